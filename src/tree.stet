@@ -1,0 +1,77 @@
+// One original, and every place inside it where a file was found. The tree enforces the original's
+// budget. A file that turns up twice has two places, and is paid for twice.
+import ./contents { Blob, Contents }
+
+// `depth` is how many levels below the original may be opened, and `size` is the total cost that
+// may come out of it.
+pub data Budget { depth: Size, size: Size }
+
+pub type Stage =
+  | unopened
+  | opened(first_child: Size)  // Its children have the places from this one on, in order.
+  | too_deep
+  | too_large  // Its contents didn't fit in what was left of the budget.
+
+pub data Place { parent: Size?, name: Text, blob: Blob, depth: Size, path_size: Size, stage: Stage }
+
+// The first place is the original itself.
+pub type Tree {
+  pub readonly budget: Budget,
+  pub readonly places: List<Place>,
+  pub readonly spent: Size = 0,
+  // Once something hasn't fit, nothing more is opened. Otherwise each of an original's files could
+  // have a helper write a whole budget's worth, only for it to be refused.
+  pub readonly is_exhausted: Bool = false,
+}
+
+pub fn Tree.new(name: Str, blob: Blob, budget: Budget) -> Tree {
+  root = Place { parent: none, name, blob, depth: 0, path_size: name.size, stage: :unopened }
+  Tree { budget, places: [root] }
+}
+
+pub fn Tree.can_open(self, at: Size) -> Bool {
+  not @is_exhausted and @places[at].stage is :unopened
+}
+
+// Gives each child of the file at this place a place of its own, if they all fit in the budget.
+pub fn Tree.open(edit self, at: Size, found: Contents) {
+  require at < @places.size and @can_open(at)
+
+  cost = found.cost(@places[at].path_size)
+  if cost > @budget.size - @spent { return @refuse(at) }
+
+  depth = @places[at].depth + 1
+  path_size = @places[at].path_size
+  children = found.children.map(child => Place {
+    parent: at,
+    name: child.name,
+    blob: child.blob,
+    depth,
+    path_size: path_size + child.name.size,
+    stage: if depth > @budget.depth { :too_deep } else { :unopened },
+  })
+
+  @spent += cost
+  @places[at].stage = :opened(@places.size)
+  @places.append(children)
+}
+
+// Notes that the file at this place holds more than the budget has room for.
+pub fn Tree.refuse(edit self, at: Size) {
+  require at < @places.size and @can_open(at)
+
+  @places[at].stage = :too_large
+  @is_exhausted = true
+}
+
+// Returns the names that lead to a place, starting with the original's.
+pub fn Tree.path(self, at: Size) -> List<Text> {
+  var names: List<Text> = [@places[at].name], current = at
+  while @places[current].parent is some(parent) {
+    names.push(@places[parent].name)
+    current = parent
+  }
+
+  names.reverse()
+  names
+}
