@@ -22,3 +22,7 @@ pub fn Contents.cost(self, path_size: Size) -> Int {
     + @children.sum(child => child.blob.size + path_size + child.name.size + overhead)
     + @failures.sum(failure => path_size + failure.size + overhead)
 }
+
+// The last word on a file. `too_large` means that its helper was stopped for writing more than
+// `limit`, which was a whole budget.
+pub type Answer = opened(Contents) | too_large(limit: Size)
