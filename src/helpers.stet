@@ -1,0 +1,92 @@
+// Runs the outside helpers on a file. A helper is never told the file's name, since its one answer
+// has to stand for the same bytes under every name.
+import exec
+import system
+import ./contents { Answer, Contents }
+import ./protocol { Malformed }
+import ./reply { Receiver, Reply, TooLarge }
+import ./store { Batch, Store }
+
+pub data Helpers { programs: List<Setting>, timeout: Duration, size_limit: Size }
+
+// A helper didn't start, or was canceled. That says nothing about the file, so it gets no answer.
+pub data CannotRun { program: Text, reason: LogLine }
+
+CannotRun is Shown {
+  fn text(self) -> LogLine { "can't run the helper {@program}: {@reason}" }
+}
+
+// How one run of a helper ended. `complaint` is the end of what it wrote to standard error.
+type Attempt = replied(Reply) | too_large | broke(reason: Text, complaint: Text)
+
+pub fn Helpers.check_exist(self) {
+  for program in @programs {
+    exec.check_exists(command(program, "file")) catch e {
+      fail CannotRun { program: copy Str(program), reason: "{e}" }
+    }
+  }
+}
+
+// Offers a file to each helper in turn, until one knows it.
+pub fn Helpers.open(self, store: Store, worker: Int, digest: Str) -> Answer {
+  file = store.path(:files, digest)
+  for program in @programs {
+    match store.with_batch(worker, (edit batch) => @attempt(edit batch, program, file)) {
+      :replied(:unknown) => {}
+      :replied(:opened(found)) => return :opened(found)
+      :too_large => return :too_large(@size_limit)
+      :broke(reason, "") => return failed("{program}: {reason}")
+      :broke(reason, complaint) => return failed("{program}: {reason}: {complaint}")
+    }
+  }
+
+  failed("no helper knows this kind of file")
+}
+
+fn failed(message: Str) -> Answer { :opened(Contents { failures: [message] }) }
+
+fn command(program: Setting, file: Path) -> Command { "{program} {exec.any_argument(file)}" }
+
+fn Helpers.attempt(self, edit batch: Batch, program: Setting, file: Path) -> Attempt {
+  @run(edit batch, program, file) catch e {
+    match e {
+      TooLarge(_) => :too_large
+      Malformed(problem) => :broke(problem.message, "")
+      else => fail e
+    }
+  }
+}
+
+fn Helpers.run(self, edit batch: Batch, program: Setting, file: Path) -> Attempt {
+  // In a tree, stopping the helper also stops whatever it started.
+  options = exec.Start { group: :tree(0s) }
+  var receiver = Receiver.new(@size_limit)
+  ended = exec.run_streaming(
+    command(program, file),
+    options,
+    @timeout,
+    chunk => receiver.add(edit batch, chunk),
+  ) catch exec.RunError(e) {
+    e.result
+  }
+
+  if why_broken(program, ended) is some(reason) {
+    return :broke(reason, ended.error.utf8_lossy().trim())
+  }
+
+  :replied(receiver.finish(edit batch))
+}
+
+fn why_broken(program: Setting, ended: exec.RunResult) -> Text? {
+  match ended.status {
+    :exited(0) => if ended.complete { none } else { "it left a process running" }
+    :exited(code) => "it exited with {code}"
+    :killed(signal) => "it was killed by signal {signal}"
+    :timed_out => "it took too long"
+    :needs_terminal => "it tried to use the terminal"
+    :too_large => panic("a streaming run has no limit on its output")
+    :canceled => fail CannotRun { program: copy Str(program), reason: "it was canceled" }
+    :not_runnable => fail CannotRun { program: copy Str(program), reason: "it isn't a program" }
+    :failed(e) => fail CannotRun { program: copy Str(program), reason: "{e}" }
+  }
+}
