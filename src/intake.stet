@@ -4,7 +4,7 @@ import ./contents { Answer, Blob, Digest }
 import ./tree { Budget, Tree }
 
 // A place in one of the trees.
-data Spot { original: Size, at: Size }
+pub data Spot { original: Size, at: Size }
 
 pub type Intake {
   pub readonly budget: Budget,
@@ -71,7 +71,14 @@ fn Intake.advance(edit self, spots: [Spot]) -> List<Digest> {
 
 // How things stand with a file at one place. `skipped` means that the size budget ran out elsewhere
 // in the original before this file's turn.
-pub type Standing = done | waiting | failed | too_deep | too_large | skipped
+pub table Standing | label: Str {
+  done             | "done"
+  waiting          | "waiting"
+  failed           | "failed"
+  too_deep         | "over the depth budget"
+  too_large        | "over the size budget"
+  skipped          | "skipped"
+}
 
 pub fn Intake.standing(self, original: Size, at: Size) -> Standing {
   place = @trees[original].places[at]
