@@ -21,7 +21,7 @@ type Attempt = replied(Reply) | too_large | broke(reason: Text, complaint: Text)
 
 pub fn Helpers.check_exist(self) {
   for program in @programs {
-    exec.check_exists(command(program, "file")) catch e {
+    exec.check_exists("{program}") catch e {
       fail CannotRun { program: copy Str(program), reason: "{e}" }
     }
   }
@@ -45,8 +45,6 @@ pub fn Helpers.open(self, store: Store, worker: Int, digest: Str) -> Answer {
 
 fn failed(message: Str) -> Answer { :opened(Contents { failures: [message] }) }
 
-fn command(program: Setting, file: Path) -> Command { "{program} {exec.any_argument(file)}" }
-
 fn Helpers.attempt(self, edit batch: Batch, program: Setting, file: Path) -> Attempt {
   @run(edit batch, program, file) catch e {
     match e {
@@ -62,7 +60,7 @@ fn Helpers.run(self, edit batch: Batch, program: Setting, file: Path) -> Attempt
   options = exec.Start { group: :tree(0s) }
   var receiver = Receiver.new(@size_limit)
   ended = exec.run_streaming(
-    command(program, file),
+    "{program} {exec.any_argument(file)}",
     options,
     @timeout,
     chunk => receiver.add(edit batch, chunk),

@@ -5,7 +5,7 @@
 // are on the disk, and their original's budget bounds how many there are.
 import ./contents { Digest }
 
-pub type Limit = Size where it >= 1
+pub type Limit = Int where it >= 1
 
 pub type Job =
   | take_in(name: Text)  // Copy an original from the inbox.

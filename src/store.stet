@@ -31,6 +31,14 @@ pub fn Store.path(self, shelf: Shelf, digest: Str) -> Path {
   "{@folder(shelf)}/{name}"
 }
 
+// Whether a file is in the store. If so, it's durable too, even if an earlier run was killed just
+// after naming it.
+pub fn Store.has_file(self, digest: Str) -> Bool {
+  if not io.exists(@path(:files, digest)) { return false }
+  io.sync(@folder(:files))
+  true
+}
+
 // The drafts of one job. They're kept all together, or else discarded.
 pub type Batch {
   store: Store,

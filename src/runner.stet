@@ -1,0 +1,130 @@
+// The pipeline. One task owns all the state and hands out jobs, and the workers do them.
+//
+// The schedule lets out no more jobs than there are workers, and each channel has room for that
+// many. So neither side ever waits to send, and they can't end up waiting on each other.
+import io
+import queue { Queue, Request, Response }
+import tasks
+import ./catalog { Summary, Unread }
+import ./contents { Answer, Blob, Digest }
+import ./helpers { Helpers }
+import ./inbox { Inbox, Unreadable }
+import ./intake { Intake }
+import ./schedule { Job, Limit, Schedule }
+import ./store { Store }
+import ./tree { Budget }
+
+pub data Setup {
+  inbox: Inbox,
+  folder: Path,
+  helpers: Helpers,
+  budget: Budget,
+  workers: Limit,
+  queue_limit: Limit,
+}
+
+type Outcome =
+  | taken_in(name: Text, Blob)
+  | unreadable(name: Text, reason: Text)
+  | answered(Digest, Answer)
+
+type Runner { setup: Setup, state: Intake, schedule: Schedule, unread: List<Unread> = [] }
+
+// Works until there's nothing left to do, and writes the catalog.
+pub fn run(setup: Setup) -> Summary {
+  store = Store.open(setup.folder)
+  var runner = Runner {
+    setup,
+    state: Intake.new(setup.budget),
+    schedule: Schedule.new(setup.workers, setup.queue_limit),
+  }
+
+  _ = Queue<Job>.new(setup.workers).with_handle(jobs => {
+    Queue<Outcome>.new(setup.workers).with_handle(
+      outcomes => tasks.all(
+        () => runner.coordinate(jobs, outcomes),
+        () => tasks.each_index(setup.workers, worker => {
+          while queue.pop(jobs) is :ok(job) { send(outcomes, perform(setup, store, worker, job)) }
+        }),
+      )
+    )
+  })
+
+  runner.publish()
+  catalog.summarize(runner.state, runner.unread)
+}
+
+fn send<T: Owned>(channel: fn(take Request<T>) -> Response<T>, take item: T) {
+  if not queue.try_put(channel, item) { panic("a channel has room for every job that's out") }
+}
+
+fn perform(setup: Setup, store: Store, worker: Int, job: Job) -> Outcome {
+  match job {
+    :open(digest) => :answered(digest, setup.helpers.open(store, worker, digest))
+    :take_in(name) => {
+      blob = setup.inbox.take_in(store, worker, name) catch Unreadable(e) {
+        return :unreadable(name, e.reason)
+      }
+
+      :taken_in(name, blob)
+    }
+  }
+}
+
+fn Runner.coordinate(
+  edit self,
+  jobs: fn(take Request<Job>) -> Response<Job>,
+  outcomes: fn(take Request<Outcome>) -> Response<Outcome>,
+) {
+  @look_in_inbox()
+  while not tasks.is_canceled() {
+    while @next_job() is some(job) { send(jobs, job) }
+    if @schedule.is_idle() { break }
+    if queue.pop_many(outcomes, @setup.workers) is :ok(batch) {
+      for outcome in batch { @apply(outcome) }
+    }
+  }
+
+  queue.close(jobs)
+}
+
+fn Runner.look_in_inbox(edit self) {
+  listing = @setup.inbox.list()
+  @unread = listing.unread
+  for name, _ in listing.files { @schedule.add_arrival(name) }
+}
+
+// Passes over files whose originals have run out of budget since they were queued.
+fn Runner.next_job(edit self) -> Job? {
+  loop {
+    job = try @schedule.start_next()
+    :open(digest) = job else return job
+    if @state.wants(digest) { return job }
+    @schedule.finish_opening(digest)
+  }
+}
+
+fn Runner.apply(edit self, outcome: Outcome) {
+  match outcome {
+    :taken_in(name, blob) => {
+      @schedule.finish_taking_in()
+      @queue_all(@state.add_original(@setup.inbox.full_name(name), blob))
+    }
+    :unreadable(name, reason) => {
+      @schedule.finish_taking_in()
+      @unread.push(@setup.inbox.unread(name, reason))
+    }
+    :answered(digest, answer) => {
+      @schedule.finish_opening(digest)
+      @queue_all(@state.record(digest, answer))
+    }
+  }
+}
+
+fn Runner.queue_all(edit self, digests: [Digest]) {
+  for digest in digests { @schedule.add_file(digest) }
+}
+
+fn Runner.publish(self) {
+  io.save_with("{@setup.folder}/catalog.json", add => catalog.write(@state, @unread, add))
+}
