@@ -9,7 +9,14 @@ pub data Blob { digest: Digest, size: Size }
 pub data Child { name: Text, blob: Blob }
 
 // `failures` says what the helper couldn't read. The rest may still be there.
-pub data Contents { text: Blob? = none, children: List<Child> = [], failures: List<Text> = [] }
+pub data Contents {
+  text: Blob? = none,
+  children: List<Child> = [],
+  failures: List<Text> = [],
+  // The helper broke before it had answered, perhaps because the machine was busy, full or shutting
+  // down. So this failure only stands until the next run.
+  is_temporary: Bool = false,
+}
 
 // What each child and each failure costs besides its bytes. Without this, any number of empty files
 // would fit in a budget.

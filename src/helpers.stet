@@ -16,8 +16,16 @@ CannotRun is Shown {
   fn text(self) -> LogLine { "can't run the helper {@program}: {@reason}" }
 }
 
-// How one run of a helper ended. `complaint` is the end of what it wrote to standard error.
-type Attempt = replied(Reply) | too_large | broke(reason: Text, complaint: Text)
+// How one run of a helper ended.
+type Attempt = replied(Reply) | too_large | broke(Fault)
+
+// `complaint` is the end of what the helper wrote to standard error.
+data Fault { reason: Text, complaint: Text = "" }
+
+fn Fault.answer(self, program: Str) -> Answer {
+  detail = if @complaint.is_empty() { "" } else { ": {@complaint}" }
+  :opened(Contents { failures: ["{program}: {@reason}{detail}"], is_temporary: true })
+}
 
 pub fn Helpers.check_exist(self) {
   for program in @programs {
@@ -35,21 +43,18 @@ pub fn Helpers.open(self, store: Store, worker: Int, digest: Str) -> Answer {
       :replied(:unknown) => {}
       :replied(:opened(found)) => return :opened(found)
       :too_large => return :too_large(@size_limit)
-      :broke(reason, "") => return failed("{program}: {reason}")
-      :broke(reason, complaint) => return failed("{program}: {reason}: {complaint}")
+      :broke(fault) => return fault.answer(program)
     }
   }
 
-  failed("no helper knows this kind of file")
+  :opened(Contents { failures: ["no helper knows this kind of file"] })
 }
-
-fn failed(message: Str) -> Answer { :opened(Contents { failures: [message] }) }
 
 fn Helpers.attempt(self, edit batch: Batch, program: Setting, file: Path) -> Attempt {
   @run(edit batch, program, file) catch e {
     match e {
       TooLarge(_) => :too_large
-      Malformed(problem) => :broke(problem.message, "")
+      Malformed(problem) => :broke(Fault { reason: problem.message })
       else => fail e
     }
   }
@@ -69,7 +74,7 @@ fn Helpers.run(self, edit batch: Batch, program: Setting, file: Path) -> Attempt
   }
 
   if why_broken(program, ended) is some(reason) {
-    return :broke(reason, ended.error.utf8_lossy().trim())
+    return :broke(Fault { reason, complaint: ended.error.utf8_lossy().trim() })
   }
 
   :replied(receiver.finish(edit batch))

@@ -9,6 +9,10 @@ fn replies(program: Str, output: Str) {
   Exec.register(program, Script { steps: [:stdout(output)] })
 }
 
+fn broke(message: Str) -> Answer {
+  :opened(Contents { failures: [message], is_temporary: true })
+}
+
 fn ask(size_limit: Size = 10_000) -> Answer {
   helpers = Helpers { programs: ["first", "second"], timeout: 1m, size_limit }
   helpers.open(Store.open("out"), 0, "abc")
@@ -28,7 +32,7 @@ test "a file goes to the next helper only if this one doesn't know it" {
 
 test "a file that no helper knows has failed" {
   for program in ["first", "second"] { replies(program, "unknown\n") }
-  expect ask() == failed("no helper knows this kind of file")
+  expect ask() == :opened(Contents { failures: ["no helper knows this kind of file"] })
 }
 
 test "nothing is kept from a helper that exits with an error" {
@@ -37,18 +41,18 @@ test "nothing is kept from a helper that exits with an error" {
     code: 4,
   })
 
-  expect ask() == failed("first: it exited with 4: oops")
+  expect ask() == broke("first: it exited with 4: oops")
   expect Fs.files.is_empty()
 }
 
 test "a helper that hangs is stopped" {
   Exec.register("first", Script { steps: [:sleep(24h)] })
-  expect ask() == failed("first: it took too long")
+  expect ask() == broke("first: it took too long")
 }
 
 test "a helper that breaks the protocol has failed" {
   replies("first", "data 1\nx")
-  expect ask() == failed("first: it sent data before naming a file")
+  expect ask() == broke("first: it sent data before naming a file")
 }
 
 test "a helper that writes too much of anything is stopped, and nothing is kept" {

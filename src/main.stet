@@ -23,6 +23,7 @@ data Options {
   jobs: Limit = 4,  // how many files to work on at once
   queue: Limit = 64,  // take in no new original while this many files are waiting
   timeout: Timeout = 5m,  // how long a helper may take over one file
+  retry_failed: Bool,  // give the files that failed in earlier runs another try
 }
 
 Options is cli.Cli {
@@ -67,6 +68,7 @@ fn run(options: Options) -> Summary {
     budget: Budget { depth: options.max_depth, size: options.max_size.bytes },
     workers: options.jobs,
     queue_limit: options.queue,
+    retries_failures: options.retry_failed,
   }
 
   setup.helpers.check_exist()

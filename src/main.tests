@@ -1,8 +1,10 @@
 // These tests run the real main on a simulated machine, with the toy helper.
-import exec
+import exec { Script }
 import json { Json }
 import sim
-import server/scenarios { CommandResult, read_file, run_command, start_command, wait, write_file }
+import server/scenarios {
+  CommandResult, power_loss, remove_file, read_file, run_command, start_command, wait, write_file,
+}
 import ./catalog { FileEntry, OriginalEntry, Unread }
 import ./toy { bundle, note, slow }
 
@@ -58,8 +60,11 @@ fn helper_runs() -> Int { Exec.calls.count(words => words[0] == "toy") }
 test "a duplicate is opened once, and lists every path" {
   zip = bundle([("memo", note("secret")), ("copy", note("secret"))])
   with_inbox([("a/mail", bundle([("docs.zip", zip)])), ("loose.zip", zip)], () => {
-    expect run_command(command)
-      == CommandResult { stdout: "2 of 2 originals complete, with 3 files at 7 paths\n" }
+    expect run_command(command) == CommandResult {
+      stdout: "2 of 2 originals complete, with 3 files at 7 paths\n",
+      stderr: "journal: log wasn't in out/journal, so a new empty one was created there\n",
+    }
+
     expect paths_of("secret") == [
       "a/mail > docs.zip > copy",
       "a/mail > docs.zip > memo",
@@ -132,5 +137,59 @@ test "a mistake on the command line ends the run with 2" {
       "{command} --max-size lots",
     )
     expect run_command(arguments).exit_code == 2 and helper_runs() == 0
+  })
+}
+
+test "a later run opens only what's new, and remembers originals that have gone" {
+  with_inbox([("first", bundle([("memo", note("hi"))]))], () => {
+    expect run_command(command).exit_code == 0
+    before = read_file("out/catalog.json")
+    expect run_command(command).exit_code == 0
+    expect read_file("out/catalog.json") == before
+
+    remove_file("in/first")
+    write_file("in/second", bundle([("again", note("hi"))]))
+    expect run_command(command).exit_code == 0
+    expect paths_of("hi") == ["first > memo", "second > again"]
+    expect helper_runs() == 3
+  })
+}
+
+test "a larger budget picks up where a smaller one stopped" {
+  with_inbox([("mail", bundle([("zip", bundle([("memo", note("x".repeat(9000)))]))]))], () => {
+    for (budget, left) in [
+      ("--max-size 5000", "mail: too_large"),
+      ("--max-depth 1", "mail > zip > memo: too_deep"),
+      ("--max-size 20000", "mail > zip: too_large"),
+    ] {
+      expect run_command("{command} {budget}").exit_code == 1 and problems() == [left]
+    }
+
+    expect run_command(command).exit_code == 0
+
+    // Only the mail is opened twice, since its first helper was stopped.
+    expect helper_runs() == 4
+  })
+}
+
+test "a file that no helper knew is tried again only on request, and its new answer lasts" {
+  with_inbox([("bad", "?")], () => {
+    expect run_command(command).exit_code == 1
+    Exec.register("better", Script { steps: [:stdout("text 2\nhi")] })
+    expect run_command("in out --helper better").exit_code == 1
+    expect run_command("in out --helper better --retry-failed").exit_code == 0
+    expect run_command(command).exit_code == 0
+    expect paths_of("hi") == ["bad"] and helper_runs() == 1
+  })
+}
+
+test "whatever stops a run, the next one finishes the work" {
+  zip = bundle([("memo", note("hi"))])
+  with_inbox([("mail", bundle([("zip", zip)])), ("zip", zip)], () => {
+    _ = simulate(() => run_command(command))
+    expect run_command(command).exit_code == 0
+    power_loss()
+    expect paths_of("hi") == ["mail > zip > memo", "zip > memo"]
+    expect read_catalog().files.all(file => read_file("out/{file.stored}")?.size == file.size)
   })
 }

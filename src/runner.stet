@@ -10,6 +10,7 @@ import ./contents { Answer, Blob, Digest }
 import ./helpers { Helpers }
 import ./inbox { Inbox, Unreadable }
 import ./intake { Intake }
+import ./journal { Entry, Journal }
 import ./schedule { Job, Limit, Schedule }
 import ./store { Store }
 import ./tree { Budget }
@@ -21,6 +22,7 @@ pub data Setup {
   budget: Budget,
   workers: Limit,
   queue_limit: Limit,
+  retries_failures: Bool,
 }
 
 type Outcome =
@@ -28,17 +30,18 @@ type Outcome =
   | unreadable(name: Text, reason: Text)
   | answered(Digest, Answer)
 
-type Runner { setup: Setup, state: Intake, schedule: Schedule, unread: List<Unread> = [] }
+type Runner {
+  setup: Setup,
+  journal: Journal,
+  state: Intake,
+  schedule: Schedule,
+  unread: List<Unread> = [],
+}
 
 // Works until there's nothing left to do, and writes the catalog.
 pub fn run(setup: Setup) -> Summary {
   store = Store.open(setup.folder)
-  var runner = Runner {
-    setup,
-    state: Intake.new(setup.budget),
-    schedule: Schedule.new(setup.workers, setup.queue_limit),
-  }
-
+  var runner = Runner.resume(setup)
   _ = Queue<Job>.new(setup.workers).with_handle(jobs => {
     Queue<Outcome>.new(setup.workers).with_handle(
       outcomes => tasks.all(
@@ -52,6 +55,20 @@ pub fn run(setup: Setup) -> Summary {
 
   runner.publish()
   catalog.summarize(runner.state, runner.unread)
+}
+
+fn Runner.resume(setup: Setup) -> Runner {
+  (saved, entries) = journal.open(setup.folder)
+  (state, wanted) = journal.replay(entries, setup.budget, setup.retries_failures)
+  var runner = Runner {
+    setup,
+    journal: saved,
+    state,
+    schedule: Schedule.new(setup.workers, setup.queue_limit),
+  }
+
+  runner.queue_all(wanted)
+  runner
 }
 
 fn send<T: Owned>(channel: fn(take Request<T>) -> Response<T>, take item: T) {
@@ -80,9 +97,7 @@ fn Runner.coordinate(
   while not tasks.is_canceled() {
     while @next_job() is some(job) { send(jobs, job) }
     if @schedule.is_idle() { break }
-    if queue.pop_many(outcomes, @setup.workers) is :ok(batch) {
-      for outcome in batch { @apply(outcome) }
-    }
+    if queue.pop_many(outcomes, @setup.workers) is :ok(batch) { @accept(batch) }
   }
 
   queue.close(jobs)
@@ -104,19 +119,33 @@ fn Runner.next_job(edit self) -> Job? {
   }
 }
 
-fn Runner.apply(edit self, outcome: Outcome) {
+// What's new is saved before it's applied, so the catalog never shows what a crash could lose.
+fn Runner.accept(edit self, outcomes: [Outcome]) {
+  var entries = List<Entry>()
+  for outcome in outcomes {
+    if @end_job(outcome) is some(entry) { entries.push(entry) }
+  }
+
+  @journal.save(entries)
+  for entry in entries { @queue_all(journal.apply(edit @state, entry)) }
+}
+
+// Frees a job's slot, and returns what has to be saved of it.
+fn Runner.end_job(edit self, outcome: Outcome) -> Entry? {
   match outcome {
     :taken_in(name, blob) => {
       @schedule.finish_taking_in()
-      @queue_all(@state.add_original(@setup.inbox.full_name(name), blob))
+      full_name = @setup.inbox.full_name(name)
+      if @state.has_original(full_name, blob.digest) { none } else { :original(full_name, blob) }
     }
     :unreadable(name, reason) => {
       @schedule.finish_taking_in()
       @unread.push(@setup.inbox.unread(name, reason))
+      none
     }
     :answered(digest, answer) => {
       @schedule.finish_opening(digest)
-      @queue_all(@state.record(digest, answer))
+      :answer(digest, answer)
     }
   }
 }
