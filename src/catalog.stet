@@ -60,7 +60,7 @@ fn original_entry(state: Intake, original: Size) -> OriginalEntry {
       problem: standing.name,
       path: tree.path(at),
       sha256: place.blob.digest,
-      details: state.failures(place.blob.digest),
+      details: state.details(place.blob.digest),
     })
   }
 

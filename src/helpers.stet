@@ -3,6 +3,7 @@
 import exec
 import system
 import ./contents { Answer, Contents }
+import ./passwords { Password }
 import ./protocol { Malformed }
 import ./reply { Receiver, Reply, TooLarge }
 import ./store { Batch, Store }
@@ -35,23 +36,56 @@ pub fn Helpers.check_exist(self) {
   }
 }
 
-// Offers a file to each helper in turn, until one knows it.
-pub fn Helpers.open(self, store: Store, worker: Int, digest: Str) -> Answer {
-  file = store.path(:files, digest)
+// `locked` says how the helper broke on any of the passwords, since the right one may be among
+// those.
+pub type Verdict = answered(Answer) | locked(notes: Set<Text>)
+
+// Offers a file to each helper in turn, until one knows it. Only a helper that asks for a password
+// is given any.
+pub fn Helpers.open(
+  self,
+  store: Store,
+  worker: Int,
+  digest: Str,
+  passwords: [Password],
+) -> Verdict {
+  errand = Errand { store, worker, file: store.path(:files, digest) }
   for program in @programs {
-    match store.with_batch(worker, (edit batch) => @attempt(edit batch, program, file)) {
+    match @attempt(errand, program, none) {
       :replied(:unknown) => {}
-      :replied(:opened(found)) => return :opened(found)
-      :too_large => return :too_large(@size_limit)
-      :broke(fault) => return fault.answer(program)
+      :replied(:locked) => return @unlock(errand, program, passwords)
+      :replied(:opened(found)) => return :answered(:opened(found))
+      :too_large => return :answered(:too_large(@size_limit))
+      :broke(fault) => return :answered(fault.answer(program))
     }
   }
 
-  :opened(Contents { failures: ["no helper knows this kind of file"] })
+  :answered(:opened(Contents { failures: ["no helper knows this kind of file"] }))
 }
 
-fn Helpers.attempt(self, edit batch: Batch, program: Setting, file: Path) -> Attempt {
-  @run(edit batch, program, file) catch e {
+data Errand { store: Store, worker: Int, file: Path }
+
+fn Helpers.unlock(self, errand: Errand, program: Setting, passwords: [Password]) -> Verdict {
+  var notes = Set<Text>()
+  for password in passwords {
+    match @attempt(errand, program, password) {
+      :replied(:locked | :unknown) => {}
+      :replied(:opened(found)) => return :answered(:opened(found))
+      :too_large => return :answered(:too_large(@size_limit))
+      // A wrong password can look like damage, so the file stays locked. The helper's complaint is
+      // left out, because it may repeat the password.
+      :broke(fault) => notes.add("{program}, given a password: {fault.reason}")
+    }
+  }
+
+  :locked(notes)
+}
+
+fn Helpers.attempt(self, errand: Errand, program: Setting, password: [u8]?) -> Attempt {
+  input = if password is some(word) { concat([word, "\n"]) } else { [] }
+  errand.store.with_batch(errand.worker, (edit batch) => {
+    @run(edit batch, program, errand.file, input)
+  }) catch e {
     match e {
       TooLarge(_) => :too_large
       Malformed(problem) => :broke(Fault { reason: problem.message })
@@ -60,14 +94,15 @@ fn Helpers.attempt(self, edit batch: Batch, program: Setting, file: Path) -> Att
   }
 }
 
-fn Helpers.run(self, edit batch: Batch, program: Setting, file: Path) -> Attempt {
+fn Helpers.run(self, edit batch: Batch, program: Setting, file: Path, input: [u8]) -> Attempt {
   // In a tree, stopping the helper also stops whatever it started.
-  options = exec.Start { group: :tree(0s) }
+  options = exec.Start { group: :tree(0s), input_permit: exec.any_input() }
   var receiver = Receiver.new(@size_limit)
   ended = exec.run_streaming(
     "{program} {exec.any_argument(file)}",
     options,
     @timeout,
+    input,
     chunk => receiver.add(edit batch, chunk),
   ) catch exec.RunError(e) {
     e.result

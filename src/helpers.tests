@@ -15,7 +15,8 @@ fn broke(message: Str) -> Answer {
 
 fn ask(size_limit: Size = 10_000) -> Answer {
   helpers = Helpers { programs: ["first", "second"], timeout: 1m, size_limit }
-  helpers.open(Store.open("out"), 0, "abc")
+  :answered(answer) = helpers.open(Store.open("out"), 0, "abc", []) else panic("it isn't locked")
+  answer
 }
 
 test "a file goes to the next helper only if this one doesn't know it" {

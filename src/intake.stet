@@ -13,6 +13,8 @@ pub type Intake {
   originals: Set<(Text, Digest)> = Set(),
   // The places where each file that has no answer yet was found.
   waiting: Map<Digest, List<Spot>> = Map(),
+  // The files that have asked for a password, with any notes on the tries.
+  locks: Map<Digest, Set<Text>> = Map(),
 }
 
 pub fn Intake.new(budget: Budget) -> Intake { Intake { budget } }
@@ -34,7 +36,12 @@ pub fn Intake.record(edit self, digest: Str, take answer: Answer) -> List<Digest
   require not @answers.has(digest)
 
   @answers[digest] = answer
+  @locks.swap_remove(digest)
   @advance(@waiting.swap_remove(digest) else [])
+}
+
+pub fn Intake.record_lock(edit self, digest: Str, notes: Set<Text>) {
+  @locks.get_or_insert(digest, Set()).add_all(notes)
 }
 
 // Whether a file needs a helper. It doesn't if it's only in originals that are out of budget.
@@ -74,6 +81,7 @@ fn Intake.advance(edit self, spots: [Spot]) -> List<Digest> {
 pub table Standing | label: Str {
   done             | "done"
   waiting          | "waiting"
+  locked           | "locked"
   failed           | "failed"
   too_deep         | "over the depth budget"
   too_large        | "over the size budget"
@@ -86,11 +94,17 @@ pub fn Intake.standing(self, original: Size, at: Size) -> Standing {
     :opened(_) => if @failures(place.blob.digest).is_empty() { :done } else { :failed }
     :too_deep => :too_deep
     :too_large => :too_large
-    :unopened => if @trees[original].is_exhausted { :skipped } else { :waiting }
+    :unopened if @trees[original].is_exhausted => :skipped
+    :unopened => if @locks.has(place.blob.digest) { :locked } else { :waiting }
   }
 }
 
-pub fn Intake.failures(self, digest: Str) -> [Text] {
+// Returns what the helpers said went wrong with a file.
+pub fn Intake.details(self, digest: Str) -> List<Text> {
+  if @locks.get(digest) is some(notes) { notes.keys() } else { @failures(digest) }
+}
+
+fn Intake.failures(self, digest: Str) -> [Text] {
   if @answers.get(digest) is some(:opened(found)) { found.failures } else { [] }
 }
 

@@ -9,6 +9,7 @@ import system
 import ./catalog { Summary }
 import ./helpers { Helpers }
 import ./inbox { Inbox }
+import ./passwords { Passwords }
 import ./runner
 import ./schedule { Limit }
 import ./tree { Budget }
@@ -18,6 +19,7 @@ data Options {
   inbox: cli.File,
   catalog: cli.File,
   helpers: Programs,  // a program that opens files. Repeat it to try several in turn
+  passwords: cli.File?,  // a file with a password on each line, which may grow during the run
   max_depth: Size = 10,  // how many levels to open below each original
   max_size: ByteCount = ByteCount { bytes: 1 << 30 },  // how much may come out of each original
   jobs: Limit = 4,  // how many files to work on at once
@@ -30,6 +32,7 @@ Options is cli.Cli {
   inbox as "INBOX"
   catalog as "CATALOG"
   helpers as "--helper PROGRAM"
+  passwords as "--passwords FILE"
   max_size as "--max-size SIZE"
   timeout as "--timeout DURATION"
 }
@@ -57,6 +60,12 @@ fn run(options: Options) -> Summary {
     fail error.other("the inbox and the catalog can't be inside each other")
   }
 
+  password_file = options.passwords?.path()
+  if password_file is some(file) and io.is_within(file, top) {
+    fail error.other("the passwords can't be in the inbox, or they'd end up in the catalog")
+  }
+
+  passwords = Passwords.load(password_file)
   setup = runner.Setup {
     inbox: Inbox.open(top),
     folder,
@@ -77,7 +86,7 @@ fn run(options: Options) -> Summary {
     fail error.other("another intake is using this catalog")
   }
 
-  runner.run(setup)
+  runner.run(setup, passwords)
 }
 
 fn main() -> u8 {

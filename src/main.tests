@@ -6,7 +6,7 @@ import server/scenarios {
   CommandResult, power_loss, remove_file, read_file, run_command, start_command, wait, write_file,
 }
 import ./catalog { FileEntry, OriginalEntry, Unread }
-import ./toy { bundle, note, slow }
+import ./toy { bundle, locked, note, slow }
 
 with scenarios
 
@@ -134,6 +134,8 @@ test "a mistake on the command line ends the run with 2" {
       "in in/out --helper toy",
       "in . --helper toy",
       "{command} --jobs 0",
+      "{command} --passwords nowhere",
+      "{command} --passwords in/a",
       "{command} --max-size lots",
     )
     expect run_command(arguments).exit_code == 2 and helper_runs() == 0
@@ -191,5 +193,47 @@ test "whatever stops a run, the next one finishes the work" {
     power_loss()
     expect paths_of("hi") == ["mail > zip > memo", "zip > memo"]
     expect read_catalog().files.all(file => read_file("out/{file.stored}")?.size == file.size)
+  })
+}
+
+test "a locked file waits for its password, and then opens at every path" {
+  safe = locked("outer", bundle([("inner", locked("sesame", note("hi")))]))
+  with_inbox([("mail", bundle([("safe", safe)])), ("loose", safe)], () => {
+    expect run_command(command).stdout.contains("mail: 1 locked\n")
+    expect problems() == ["loose: locked", "mail > safe: locked"]
+
+    write_file("words", "wrong\nouter\n")
+    expect run_command("{command} --passwords words").exit_code == 1
+    expect problems() == ["loose > inner: locked", "mail > safe > inner: locked"]
+
+    write_file("words", "sesame\n")
+    expect run_command("{command} --passwords words").exit_code == 0
+    expect paths_of("hi") == ["loose > inner", "mail > safe > inner"]
+  })
+}
+
+test "a password that comes during a run isn't missed, whenever it comes" {
+  seconds = each(0..12)
+  with_inbox([("safe", slow(3, locked("late", note("hi")))), ("long", slow(13, note("")))], () => {
+    write_file("words", "early\n")
+    process = start_command("{command} --passwords words")
+    wait(1s * seconds)
+    write_file("words", "late\n")
+    expect process.wait_for_exit(1m) == 0 and paths_of("hi") == ["safe"]
+  })
+}
+
+test "a helper that breaks on a wrong password leaves the file locked, and leaks nothing" {
+  with_inbox([("safe", locked("sesame", note("hi")))], () => {
+    write_file("words", "poison ivy\n")
+    expect run_command("{command} --passwords words").exit_code == 1
+    problem = read_catalog().originals[0].problems[0]
+    expect problem.problem == "locked"
+    expect problem.details == ["toy, given a password: it exited with 4"]
+
+    write_file("words", "poison ivy\nsesame\n")
+    expect run_command("{command} --passwords words").exit_code == 0
+    remove_file("words")
+    expect scenarios.count_files_containing("ivy") == 0
   })
 }

@@ -1,7 +1,13 @@
 // Reads a helper's reply as it arrives. README.md describes the protocol.
 
 // `text` and `data` hold any part of a record's bytes, depending on how they arrived.
-pub type Piece = text(List<u8>) | file(name: Text) | data(List<u8>) | failure(Text) | unknown
+pub type Piece =
+  | text(List<u8>)
+  | file(name: Text)
+  | data(List<u8>)
+  | failure(Text)
+  | locked
+  | unknown
 
 pub table Malformed | message: Str {
   bad_record        | "its reply isn't in the protocol"
@@ -56,6 +62,7 @@ fn Parser.end_line(edit self) -> Piece? {
   match line.cut(' ') {
     ("file", some(name)) => return :file(name)
     ("failure", some(message)) => return :failure(message)
+    ("locked", none) => return :locked
     ("unknown", none) => return :unknown
     ("text", some(digits)) => if parse_size(digits) is some(size) { @expecting = :text(size) }
     ("data", some(digits)) => if parse_size(digits) is some(size) { @expecting = :data(size) }

@@ -17,13 +17,15 @@ fn parse(reply: [u8], chunk_size: Size = 1 << 16) -> List<Piece> {
 }
 
 test "a reply reads the same wherever it's split" {
-  reply = "text 3\nhi\nfile a b.txt\ndata 7\nfile x\ndata 0\nfile \nfailure no luck\nunknown\n"
+  reply =
+    "text 3\nhi\nfile a b.txt\ndata 7\nfile x\ndata 0\nfile \nfailure no luck\nlocked\nunknown\n"
   expected: List<Piece> = [
     :text("hi\n".bytes),
     :file("a b.txt"),
     :data("file x\n".bytes),
     :file(""),
     :failure("no luck"),
+    :locked,
     :unknown,
   ]
   expect parse(reply, each(1..=reply.size)) == expected

@@ -6,7 +6,7 @@ import ./store { Batch, Draft }
 
 pub data TooLarge {}
 
-pub type Reply = opened(Contents) | unknown
+pub type Reply = opened(Contents) | locked | unknown
 
 pub type Receiver {
   // What's left of the limit. This never charges more than `Contents.cost` will, so a reply that's
@@ -16,7 +16,8 @@ pub type Receiver {
   found: Contents = Contents {},
   text: Draft? = none,
   child: (Text, Draft)? = none,
-  is_unknown: Bool = false,
+  // The reply of a helper that can't open the file, which overrides anything else that it sent.
+  refusal: Reply? = none,
 }
 
 pub fn Receiver.new(limit: Size) -> Receiver { Receiver { room: limit } }
@@ -37,7 +38,7 @@ fn cost(piece: Piece) -> Int {
   match piece {
     :text(bytes) | :data(bytes) => bytes.size
     :file(words) | :failure(words) => words.size + overhead
-    :unknown => 0
+    :locked | :unknown => 0
   }
 }
 
@@ -56,7 +57,8 @@ fn Receiver.apply(edit self, edit batch: Batch, piece: Piece) {
       child.1.add(bytes)
     }
     :failure(message) => @found.failures.push(message)
-    :unknown => @is_unknown = true
+    :locked => @refusal = :locked
+    :unknown => @refusal = :unknown
   }
 }
 
@@ -69,7 +71,7 @@ fn Receiver.finish_child(edit self, edit batch: Batch) {
 // store.
 pub fn Receiver.finish(edit self, edit batch: Batch) -> Reply {
   @parser.finish()
-  if @is_unknown { return :unknown }
+  if @refusal is some(refusal) { return refusal }
   @finish_child(edit batch)
   if @text.take() is some(draft) { @found.text = batch.finish(draft, :text) }
   batch.keep()

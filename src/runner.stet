@@ -6,14 +6,17 @@ import io
 import queue { Queue, Request, Response }
 import tasks
 import ./catalog { Summary, Unread }
-import ./contents { Answer, Blob, Digest }
-import ./helpers { Helpers }
+import ./contents { Blob, Digest }
+import ./helpers { Helpers, Verdict }
 import ./inbox { Inbox, Unreadable }
 import ./intake { Intake }
 import ./journal { Entry, Journal }
+import ./passwords { Password, Passwords }
 import ./schedule { Job, Limit, Schedule }
 import ./store { Store }
 import ./tree { Budget }
+
+const look_interval = 2s
 
 pub data Setup {
   inbox: Inbox,
@@ -25,13 +28,16 @@ pub data Setup {
   retries_failures: Bool,
 }
 
+data Order { job: Job, passwords: Frozen<List<Password>> }
+
 type Outcome =
   | taken_in(name: Text, Blob)
   | unreadable(name: Text, reason: Text)
-  | answered(Digest, Answer)
+  | tried(Digest, Verdict)
 
 type Runner {
   setup: Setup,
+  passwords: Passwords,
   journal: Journal,
   state: Intake,
   schedule: Schedule,
@@ -39,15 +45,17 @@ type Runner {
 }
 
 // Works until there's nothing left to do, and writes the catalog.
-pub fn run(setup: Setup) -> Summary {
+pub fn run(setup: Setup, take passwords: Passwords) -> Summary {
   store = Store.open(setup.folder)
-  var runner = Runner.resume(setup)
-  _ = Queue<Job>.new(setup.workers).with_handle(jobs => {
+  var runner = Runner.resume(setup, passwords)
+  _ = Queue<Order>.new(setup.workers).with_handle(orders => {
     Queue<Outcome>.new(setup.workers).with_handle(
       outcomes => tasks.all(
-        () => runner.coordinate(jobs, outcomes),
+        () => runner.coordinate(orders, outcomes),
         () => tasks.each_index(setup.workers, worker => {
-          while queue.pop(jobs) is :ok(job) { send(outcomes, perform(setup, store, worker, job)) }
+          while queue.pop(orders) is :ok(order) {
+            send(outcomes, perform(setup, store, worker, order))
+          }
         }),
       )
     )
@@ -57,11 +65,12 @@ pub fn run(setup: Setup) -> Summary {
   catalog.summarize(runner.state, runner.unread)
 }
 
-fn Runner.resume(setup: Setup) -> Runner {
+fn Runner.resume(setup: Setup, take passwords: Passwords) -> Runner {
   (saved, entries) = journal.open(setup.folder)
   (state, wanted) = journal.replay(entries, setup.budget, setup.retries_failures)
   var runner = Runner {
     setup,
+    passwords,
     journal: saved,
     state,
     schedule: Schedule.new(setup.workers, setup.queue_limit),
@@ -75,9 +84,11 @@ fn send<T: Owned>(channel: fn(take Request<T>) -> Response<T>, take item: T) {
   if not queue.try_put(channel, item) { panic("a channel has room for every job that's out") }
 }
 
-fn perform(setup: Setup, store: Store, worker: Int, job: Job) -> Outcome {
-  match job {
-    :open(digest) => :answered(digest, setup.helpers.open(store, worker, digest))
+fn perform(setup: Setup, store: Store, worker: Int, order: Order) -> Outcome {
+  match order.job {
+    :open(digest, from, to) => {
+      :tried(digest, setup.helpers.open(store, worker, digest, order.passwords[from..to]))
+    }
     :take_in(name) => {
       blob = setup.inbox.take_in(store, worker, name) catch Unreadable(e) {
         return :unreadable(name, e.reason)
@@ -90,17 +101,24 @@ fn perform(setup: Setup, store: Store, worker: Int, job: Job) -> Outcome {
 
 fn Runner.coordinate(
   edit self,
-  jobs: fn(take Request<Job>) -> Response<Job>,
+  orders: fn(take Request<Order>) -> Response<Order>,
   outcomes: fn(take Request<Outcome>) -> Response<Outcome>,
 ) {
   @look_in_inbox()
+  var next_look = Clock.monotonic()
   while not tasks.is_canceled() {
-    while @next_job() is some(job) { send(jobs, job) }
+    if Clock.monotonic() >= next_look or @schedule.is_idle() {
+      @look_for_passwords()
+      next_look = Clock.monotonic() + look_interval
+    }
+
+    while @next_job() is some(job) { send(orders, Order { job, passwords: @passwords.list }) }
     if @schedule.is_idle() { break }
-    if queue.pop_many(outcomes, @setup.workers) is :ok(batch) { @accept(batch) }
+    arrived = tasks.limit_waits(look_interval, () => queue.pop_many(outcomes, @setup.workers))
+    if arrived is :ok(batch) { @accept(batch) }
   }
 
-  queue.close(jobs)
+  queue.close(orders)
 }
 
 fn Runner.look_in_inbox(edit self) {
@@ -109,11 +127,16 @@ fn Runner.look_in_inbox(edit self) {
   for name, _ in listing.files { @schedule.add_arrival(name) }
 }
 
+fn Runner.look_for_passwords(edit self) {
+  @passwords.refresh()
+  @schedule.set_passwords(@passwords.list.size)
+}
+
 // Passes over files whose originals have run out of budget since they were queued.
 fn Runner.next_job(edit self) -> Job? {
   loop {
     job = try @schedule.start_next()
-    :open(digest) = job else return job
+    :open(digest, _, _) = job else return job
     if @state.wants(digest) { return job }
     @schedule.finish_opening(digest)
   }
@@ -143,7 +166,12 @@ fn Runner.end_job(edit self, outcome: Outcome) -> Entry? {
       @unread.push(@setup.inbox.unread(name, reason))
       none
     }
-    :answered(digest, answer) => {
+    :tried(digest, :locked(notes)) => {
+      @schedule.finish_locked(digest)
+      @state.record_lock(digest, notes)
+      none
+    }
+    :tried(digest, :answered(answer)) => {
       @schedule.finish_opening(digest)
       :answer(digest, answer)
     }

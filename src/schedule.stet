@@ -9,9 +9,11 @@ pub type Limit = Int where it >= 1
 
 pub type Job =
   | take_in(name: Text)  // Copy an original from the inbox.
-  | open(Digest)         // Hand a file to the helpers.
+  // Hand a file to the helpers, with this range of the passwords.
+  | open(Digest, from: Size, to: Size)
 
-type Turn = queued | running
+// `tried` counts the passwords that a file has had, including those of the job that's running.
+type Turn = queued(tried: Size) | running(tried: Size) | asleep(tried: Size)
 
 pub type Schedule {
   slots: Limit,
@@ -22,6 +24,7 @@ pub type Schedule {
   turns: Map<Digest, Turn> = Map(),
   taking_in: Size = 0,
   opening: Size = 0,
+  passwords: Size = 0,
 }
 
 pub fn Schedule.new(slots: Limit, queue_limit: Limit) -> Schedule {
@@ -33,7 +36,7 @@ pub fn Schedule.add_arrival(edit self, name: Str) { @arrivals.push_back(name) }
 // Queues a file, unless it's in hand already.
 pub fn Schedule.add_file(edit self, digest: Str) {
   if @turns.has(digest) { return }
-  @turns[digest] = :queued
+  @turns[digest] = :queued(0)
   @queue.push_back(digest)
 }
 
@@ -48,9 +51,10 @@ pub fn Schedule.start_next(edit self) -> Job? {
   }
 
   digest = try @queue.pop_front()
-  @turns[digest] = :running
+  some(:queued(tried)) = @turns.get(digest) else panic("a file in the queue is marked as queued")
+  @turns[digest] = :running(@passwords)
   @opening += 1
-  :open(digest)
+  :open(digest, tried, @passwords)
 }
 
 pub fn Schedule.finish_taking_in(edit self) {
@@ -60,10 +64,38 @@ pub fn Schedule.finish_taking_in(edit self) {
 }
 
 pub fn Schedule.finish_opening(edit self, digest: Str) {
-  require @opening > 0 and @turns.get(digest) is some(:running)
+  require @opening > 0 and @turns.get(digest) is some(:running(_))
 
   @turns.swap_remove(digest)
   @opening -= 1
+}
+
+// A locked file sleeps, and holds no slot or place in the queue. But a password may have come while
+// its job was running.
+pub fn Schedule.finish_locked(edit self, digest: Str) {
+  require @opening > 0 and @turns.get(digest) is some(:running(_))
+
+  some(:running(tried)) = @turns.get(digest) else panic("it's required")
+  @opening -= 1
+  if tried < @passwords {
+    @turns[digest] = :queued(tried)
+    @queue.push_back(digest)
+  } else {
+    @turns[digest] = :asleep(tried)
+  }
+}
+
+// Notes how many passwords there are now, and wakes the locked files if that's more than before.
+pub fn Schedule.set_passwords(edit self, count: Size) {
+  if count <= @passwords { return }
+  for digest in @turns.keys() {
+    if @turns[digest] is :asleep(tried) {
+      @turns[digest] = :queued(tried)
+      @queue.push_back(digest)
+    }
+  }
+
+  @passwords = count
 }
 
 pub fn Schedule.is_idle(self) -> Bool {

@@ -51,7 +51,11 @@ pub type Draft { path: Path, file: io.File, hash: Sha256 }
 
 // Runs `work` with an empty batch, and then discards whatever it didn't keep. Each worker has a
 // folder of its own for that.
-pub fn Store.with_batch<T: Owned, E>(self, worker: Int, work: fn(edit Batch) -> T fails E) -> T {
+pub fn Store.with_batch<T: Owned, E>(
+  self,
+  worker: Int,
+  work: fn(edit Batch) -> T fails E | io.Error,
+) -> T {
   folder: Path = "{@drafts()}/{worker}"
   io.make_folders(folder, durable: false)
   var batch = Batch { store: self, folder }

@@ -11,6 +11,8 @@ pub fn bundle(children: [(Str, Text)]) -> Text {
 
 pub fn slow(seconds: Int, file: Str) -> Text { "sleep {seconds}\n{file}" }
 
+pub fn locked(password: Str, file: Str) -> Text { "lock {password}\n{file}" }
+
 pub const crashing = "crash\n"
 pub const quine = "quine\n"
 pub const bomb = "bomb\n"
@@ -27,6 +29,13 @@ fn respond(file: Str) -> u8 {
     ("sleep", some(seconds)) => {
       _ = tasks.sleep(1s * (seconds.to_int() else return 2))
       respond(rest)
+    }
+    ("lock", some(password)) => {
+      given = io.read_stdin().utf8_lossy()
+      if given == "{password}\n" { return respond(rest) }
+      if not given.starts_with("poison") { return say("locked\n") }
+      io.print_error("choked on {given}")
+      4
     }
     ("quine", none) => say("file again\ndata {file.size}\n{file}")
     ("bomb", none) => {
