@@ -15,14 +15,23 @@ pub fn Inbox.full_name(self, name: Str) -> Text { "{@real_path.trim_suffix("/")}
 
 pub data Listing { files: Map<Text, io.Stat> = Map(), unread: List<Unread> = [] }
 
+// This isn't `io.walk`, which gives up on a whole folder if one of its entries can't be looked at.
 pub fn Inbox.list(self) -> Listing {
-  var listing = Listing {}
-  entries = io.walk(@top, _ => true, (name, e) => listing.unread.push(@unread(name, "{e.reason}")))
-  for entry in entries {
-    match entry.stat.kind {
-      :file => listing.files[entry.name] = entry.stat
-      :folder => {}
-      else => listing.unread.push(@unread(entry.name, "it isn't a regular file"))
+  folder = io.Folder.open_to_read(@top)
+  var listing = Listing {}, names = folder.list_names()
+  var at = 0
+  while names.get(at) is some(name) {
+    at += 1
+    {
+      stat = folder.stat(name) else continue
+      match stat.kind {
+        :file => listing.files[name] = stat
+        :folder => names += folder.list_names(name).map(inner => "{name}/{inner}")
+        else => listing.unread.push(@unread(name, "it isn't a regular file"))
+      }
+    } catch e {
+      if tasks.is_canceled() { fail e }
+      listing.unread.push(@unread(name, "{e.reason}"))
     }
   }
 

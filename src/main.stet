@@ -5,6 +5,7 @@ import cli
 import error
 import io
 import settings
+import sockets
 import system
 import ./catalog { Summary }
 import ./helpers { Helpers }
@@ -26,6 +27,7 @@ data Options {
   queue: Limit = 64,  // take in no new original while this many files are waiting
   timeout: Timeout = 5m,  // how long a helper may take over one file
   retry_failed: Bool,  // give the files that failed in earlier runs another try
+  watch: Bool,  // keep running, and take in originals as they arrive
 }
 
 Options is cli.Cli {
@@ -78,6 +80,7 @@ fn run(options: Options) -> Summary {
     workers: options.jobs,
     queue_limit: options.queue,
     retries_failures: options.retry_failed,
+    watches: options.watch,
   }
 
   setup.helpers.check_exist()
@@ -89,11 +92,21 @@ fn run(options: Options) -> Summary {
   runner.run(setup, passwords)
 }
 
+fn run_and_report(options: Options) -> u8 {
+  summary = run(options) catch e { return io.report(2, "intake: {e}") }
+  for line in summary.lines { Console.print(line) }
+  if summary.is_complete { 0 } else { 1 }
+}
+
+// How long there is after a signal to stop the helpers and write the catalog.
+const grace = 1m
+
 fn main() -> u8 {
   // The catalog holds what was in locked files.
   system.private_file_modes()
   options = cli.read<Options>("intake") catch e { return cli.report(e) }
-  summary = run(options) catch e { return io.report(2, "intake: {e}") }
-  for line in summary.lines { Console.print(line) }
-  if summary.is_complete { 0 } else { 1 }
+  (exit_code, received) =
+    sockets.until_signal([:int, :term, :hup], grace, () => run_and_report(options))
+  if received is some(signal) { Signals.exit_with_signal(signal) }
+  exit_code
 }

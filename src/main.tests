@@ -237,3 +237,66 @@ test "a helper that breaks on a wrong password leaves the file locked, and leaks
     expect scenarios.count_files_containing("ivy") == 0
   })
 }
+
+test "a watch takes in new originals and passwords, and keeps the catalog up to date" {
+  with_inbox([("safe", locked("sesame", note("hi")))], () => {
+    write_file("words", "")
+    process = start_command("{command} --passwords words --watch")
+    wait(10s)
+    expect problems() == ["safe: locked"]
+
+    write_file("in/new/mail", bundle([("memo", note("hi"))]))
+    wait(10s)
+    expect complete() == ["new/mail"]
+
+    write_file("words", "sesame\n")
+    wait(10s)
+    expect paths_of("hi") == ["new/mail > memo", "safe"] and problems() == []
+
+    runs = helper_runs()
+    wait(1m)
+    expect helper_runs() == runs and process.exit_code() is none
+  })
+}
+
+test "a watch leaves a file until it stops growing, and takes it again if it's replaced" {
+  with_inbox([("mail", "")], () => {
+    _ = start_command("{command} --watch")
+    for size in 1..10 {
+      write_file("in/mail", "x".repeat(size))
+      wait(1s)
+    }
+
+    for text in ["first", "second one"] {
+      write_file("in/mail", note(text))
+      wait(10s)
+    }
+
+    expect complete() == ["mail", "mail"] and helper_runs() == 2
+  })
+}
+
+test "a signal leaves a catalog that shows what's unfinished, and the next run does just that" {
+  with_inbox([("mail", bundle([("quick", note("a")), ("long", slow(30, note("b")))]))], () => {
+    process = start_command(command)
+    wait(5s)
+    process.signal(:term)
+    expect process.wait_for_exit(10s) == 128 + 15
+    expect problems() == ["mail > long: waiting"] and complete() == []
+    expect run_command(command).exit_code == 0 and helper_runs() == 4
+  })
+}
+
+test "a file that can't be read is reported, and a watch takes it once it can be" {
+  with_inbox([("shut", note("a")), ("fine", note("b"))], () => {
+    scenarios.main_host().edit_disk(disk => disk.denied = ["in/shut"])
+    expect run_command(command).exit_code == 1
+    expect read_catalog().unread.map(entry => short([entry.name])) == ["shut"]
+
+    _ = start_command("{command} --watch")
+    wait(10s)
+    scenarios.main_host().edit_disk(disk => disk.denied = [])
+    wait(10s)
+    expect read_catalog().unread == [] and complete() == ["fine", "shut"]
+  })
+}

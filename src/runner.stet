@@ -5,6 +5,7 @@
 import io
 import queue { Queue, Request, Response }
 import tasks
+import ./arrivals { Arrivals }
 import ./catalog { Summary, Unread }
 import ./contents { Blob, Digest }
 import ./helpers { Helpers, Verdict }
@@ -16,7 +17,11 @@ import ./schedule { Job, Limit, Schedule }
 import ./store { Store }
 import ./tree { Budget }
 
+// How often to look for new passwords and originals.
 const look_interval = 2s
+
+// How often to write the catalog while there's still work to do.
+const publish_interval = 1m
 
 pub data Setup {
   inbox: Inbox,
@@ -26,6 +31,7 @@ pub data Setup {
   workers: Limit,
   queue_limit: Limit,
   retries_failures: Bool,
+  watches: Bool,
 }
 
 data Order { job: Job, passwords: Frozen<List<Password>> }
@@ -41,28 +47,24 @@ type Runner {
   journal: Journal,
   state: Intake,
   schedule: Schedule,
-  unread: List<Unread> = [],
+  arrivals: Arrivals = Arrivals.new(),
+  // What tells whether catalog.json is out of date.
+  has_news: Bool = true,
+  published_unread: List<Unread> = [],
+  published_at: MonotonicTime,
 }
 
-// Works until there's nothing left to do, and writes the catalog.
+// Works until there's nothing left to do or, if it's watching, until the task is canceled.
 pub fn run(setup: Setup, take passwords: Passwords) -> Summary {
   store = Store.open(setup.folder)
   var runner = Runner.resume(setup, passwords)
-  _ = Queue<Order>.new(setup.workers).with_handle(orders => {
-    Queue<Outcome>.new(setup.workers).with_handle(
-      outcomes => tasks.all(
-        () => runner.coordinate(orders, outcomes),
-        () => tasks.each_index(setup.workers, worker => {
-          while queue.pop(orders) is :ok(order) {
-            send(outcomes, perform(setup, store, worker, order))
-          }
-        }),
-      )
-    )
-  })
+  runner.work(store) catch e {
+    // A cancel makes the jobs that are running fail, and the next run does them again.
+    if not tasks.is_canceled() { fail e }
+  }
 
-  runner.publish()
-  catalog.summarize(runner.state, runner.unread)
+  tasks.uncanceled(forever, () => runner.publish())
+  catalog.summarize(runner.state, runner.arrivals.unread())
 }
 
 fn Runner.resume(setup: Setup, take passwords: Passwords) -> Runner {
@@ -74,10 +76,27 @@ fn Runner.resume(setup: Setup, take passwords: Passwords) -> Runner {
     journal: saved,
     state,
     schedule: Schedule.new(setup.workers, setup.queue_limit),
+    published_at: Clock.monotonic(),
   }
 
   runner.queue_all(wanted)
   runner
+}
+
+fn Runner.work(edit self, store: Store) {
+  setup = copy @setup
+  _ = Queue<Order>.new(setup.workers).with_handle(orders => {
+    Queue<Outcome>.new(setup.workers).with_handle(
+      outcomes => tasks.all(
+        () => @coordinate(orders, outcomes),
+        () => tasks.each_index(setup.workers, worker => {
+          while queue.pop(orders) is :ok(order) {
+            send(outcomes, perform(setup, store, worker, order))
+          }
+        }),
+      )
+    )
+  })
 }
 
 fn send<T: Owned>(channel: fn(take Request<T>) -> Response<T>, take item: T) {
@@ -104,27 +123,33 @@ fn Runner.coordinate(
   orders: fn(take Request<Order>) -> Response<Order>,
   outcomes: fn(take Request<Outcome>) -> Response<Outcome>,
 ) {
+  @look_for_passwords()
   @look_in_inbox()
-  var next_look = Clock.monotonic()
+  var looked_at = Clock.monotonic()
   while not tasks.is_canceled() {
-    if Clock.monotonic() >= next_look or @schedule.is_idle() {
+    while @next_job() is some(job) { send(orders, Order { job, passwords: @passwords.list }) }
+    if @schedule.is_idle() and not @setup.watches {
       @look_for_passwords()
-      next_look = Clock.monotonic() + look_interval
+      if @schedule.is_idle() { break } else { continue }
     }
 
-    while @next_job() is some(job) { send(orders, Order { job, passwords: @passwords.list }) }
-    if @schedule.is_idle() { break }
     arrived = tasks.limit_waits(look_interval, () => queue.pop_many(outcomes, @setup.workers))
     if arrived is :ok(batch) { @accept(batch) }
+    if Clock.monotonic() - looked_at >= look_interval {
+      @publish_if_due()
+      @look_for_passwords()
+      if @setup.watches { @look_in_inbox() }
+      looked_at = Clock.monotonic()
+    }
   }
 
   queue.close(orders)
 }
 
 fn Runner.look_in_inbox(edit self) {
-  listing = @setup.inbox.list()
-  @unread = listing.unread
-  for name, _ in listing.files { @schedule.add_arrival(name) }
+  for name in @arrivals.notice(@setup.inbox.list(), must_settle: @setup.watches) {
+    @schedule.add_arrival(name)
+  }
 }
 
 fn Runner.look_for_passwords(edit self) {
@@ -150,6 +175,7 @@ fn Runner.accept(edit self, outcomes: [Outcome]) {
   }
 
   @journal.save(entries)
+  if not entries.is_empty() { @has_news = true }
   for entry in entries { @queue_all(journal.apply(edit @state, entry)) }
 }
 
@@ -158,17 +184,19 @@ fn Runner.end_job(edit self, outcome: Outcome) -> Entry? {
   match outcome {
     :taken_in(name, blob) => {
       @schedule.finish_taking_in()
+      @arrivals.was_read(name)
       full_name = @setup.inbox.full_name(name)
       if @state.has_original(full_name, blob.digest) { none } else { :original(full_name, blob) }
     }
     :unreadable(name, reason) => {
       @schedule.finish_taking_in()
-      @unread.push(@setup.inbox.unread(name, reason))
+      @arrivals.was_unreadable(name, @setup.inbox.unread(name, reason))
       none
     }
     :tried(digest, :locked(notes)) => {
       @schedule.finish_locked(digest)
       @state.record_lock(digest, notes)
+      @has_news = true
       none
     }
     :tried(digest, :answered(answer)) => {
@@ -182,6 +210,16 @@ fn Runner.queue_all(edit self, digests: [Digest]) {
   for digest in digests { @schedule.add_file(digest) }
 }
 
-fn Runner.publish(self) {
-  io.save_with("{@setup.folder}/catalog.json", add => catalog.write(@state, @unread, add))
+fn Runner.publish_if_due(edit self) {
+  is_outdated = @has_news or @arrivals.unread() != @published_unread
+  is_time = @schedule.is_idle() or Clock.monotonic() - @published_at >= publish_interval
+  if is_outdated and is_time { @publish() }
+}
+
+fn Runner.publish(edit self) {
+  unread = @arrivals.unread()
+  io.save_with("{@setup.folder}/catalog.json", add => catalog.write(@state, unread, add))
+  @has_news = false
+  @published_unread = unread
+  @published_at = Clock.monotonic()
 }
