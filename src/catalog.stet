@@ -117,7 +117,7 @@ pub fn summarize(state: Intake, unread: [Unread]) -> Summary {
   files = spots_by_file(state).size.with_noun("file", "files")
   paths = state.trees.sum(tree => tree.places.size).with_noun("path", "paths")
   originals = state.trees.size.with_noun("original", "originals")
-  lines.push("{complete} of {originals} complete, with {files} at {paths}")
+  lines.push("{complete.with_commas()} of {originals} complete, with {files} at {paths}")
   Summary {
     // Strangers choose these names, and mustn't be able to control the terminal.
     lines: lines.map(line => printf.replace_control_chars(line)),
@@ -131,6 +131,6 @@ fn count_problems(state: Intake, original: Size) -> Text {
 
   Standing.all
     .filter(standing => standing is not :done and counts.has(standing))
-    .map(standing => "{counts[standing]} {standing.label}")
+    .map(standing => "{counts[standing].with_commas()} {standing.label}")
     .join(", ")
 }

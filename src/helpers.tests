@@ -61,7 +61,7 @@ test "a helper that writes too much of anything is stopped, and nothing is kept"
   output = each(
     "text 99999\n{long}",
     "file a\ndata 99999\n{long}",
-    "file {long}",
+    "file {long}\n",
     "file a\nfile b\nfile c\n",
     "failure a\nfailure b\nfailure c\n",
   )

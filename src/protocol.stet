@@ -11,18 +11,19 @@ pub type Piece =
 
 pub table Malformed | message: Str {
   bad_record        | "its reply isn't in the protocol"
+  long_line         | "its reply has a line of over 1 MiB"
   stray_data        | "it sent data before naming a file"
   cut_short         | "its reply ends in the middle of a record"
 }
+
+// A line is held in memory, unlike the bytes that follow it.
+const max_line_bytes = 1 << 20
 
 type Expecting = line | text(left: Size) | data(left: Size)
 
 pub type Parser { expecting: Expecting = :line, line: List<u8> = [] }
 
 pub fn Parser.new() -> Parser { Parser {} }
-
-// How many bytes are being held until their line ends.
-pub fn Parser.held_bytes(self) -> Size { @line.size }
 
 // Returns the pieces in the next chunk of a reply, which may end anywhere.
 pub fn Parser.read(edit self, chunk: [u8]) -> List<Piece> {
@@ -31,6 +32,7 @@ pub fn Parser.read(edit self, chunk: [u8]) -> List<Piece> {
     match @expecting {
       :line => {
         (start, after) = rest.cut('\n')
+        if @line.size + start.size > max_line_bytes { fail Malformed.long_line }
         @line.extend(start)
         rest = after else break
         if @end_line() is some(piece) { pieces.push(piece) }

@@ -36,6 +36,7 @@ test "a reply that breaks the protocol is refused" {
     each("hello\n", "\n", "text\n", "text -1\n", "data 99999999999999999999\n")
   ) fails :bad_record
   expect parse(each("text 5\nabc", "file a", "data 1\n")) fails :cut_short
+  expect parse("file {"x".repeat(1 << 20)}") fails :long_line
 }
 
 test "a child's bytes come through whatever they are" (bytes: List<u8>, chunk_size: u8) {

@@ -22,16 +22,11 @@ pub type Receiver {
 
 pub fn Receiver.new(limit: Size) -> Receiver { Receiver { room: limit } }
 
-// The length of the longest record that costs nothing, which is a size of 19 digits.
-const free_line_bytes = "text ".size + 19
-
 pub fn Receiver.add(edit self, edit batch: Batch, chunk: [u8]) {
   for piece in @parser.read(chunk) {
     @room = Size.of(@room - cost(piece)) else fail TooLarge {}
     @apply(edit batch, piece)
   }
-
-  if @parser.held_bytes() > max(@room, free_line_bytes) { fail TooLarge {} }
 }
 
 fn cost(piece: Piece) -> Int {
