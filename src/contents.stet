@@ -25,6 +25,8 @@ pub const overhead = 4096
 // Returns how much of a size budget these contents use, if they're found below a path of
 // `path_size` bytes. Paths count because the catalog spells out each one.
 pub fn Contents.cost(self, path_size: Size) -> Int {
+  claim result >= (@text?.size else 0) + @children.sum(child => child.blob.size + 4096)
+
   (@text?.size else 0)
     + @children.sum(child => child.blob.size + path_size + child.name.size + overhead)
     + @failures.sum(failure => path_size + failure.size + overhead)

@@ -23,6 +23,19 @@ pub type Tree {
   // have a helper write a whole budget's worth, only for it to be refused.
   pub readonly is_exhausted: Bool = false,
 }
+  claim @places.size > 0 and @places[0].parent is none and @places[0].depth == 0
+  claim every at in 1..@places.size {
+    @places[at].parent is some(parent)
+      and parent < at
+      and @places[at].depth == @places[parent].depth + 1
+  }
+  // A file past the depth budget is never opened, and is always marked.
+  claim every place in @places { (place.stage is :too_deep) == (place.depth > @budget.depth) }
+  claim @spent <= @budget.size
+  // The budget bounds both the bytes of an original's descendants and how many there are.
+  claim @places.sum(place => place.blob.size + 4096) <= @places[0].blob.size + 4096 + @spent
+  // The work never stops for the size budget without a place that says so.
+  claim @is_exhausted == any place in @places { place.stage is :too_large }
 
 pub fn Tree.new(name: Str, blob: Blob, budget: Budget) -> Tree {
   root = Place { parent: none, name, blob, depth: 0, path_size: name.size, stage: :unopened }
@@ -36,6 +49,13 @@ pub fn Tree.can_open(self, at: Size) -> Bool {
 // Gives each child of the file at this place a place of its own, if they all fit in the budget.
 pub fn Tree.open(edit self, at: Size, found: Contents) {
   require at < @places.size and @can_open(at)
+  claim @budget == old @budget
+  claim if found.cost(old @places[at].path_size) > old (@budget.size - @spent) {
+    @places[at].stage is :too_large and @places.size == old @places.size
+  } else {
+    @places[at].stage == :opened(old @places.size)
+      and @spent == old @spent + found.cost(old @places[at].path_size)
+  }
 
   cost = found.cost(@places[at].path_size)
   if cost > @budget.size - @spent { return @refuse(at) }
