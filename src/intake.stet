@@ -16,6 +16,7 @@ pub type Intake {
   // The files that have asked for a password, with any notes on the tries.
   locks: Map<Digest, Set<Text>> = Map(),
 }
+  claim every each_tree in @trees { each_tree.budget == @budget and each_tree.follows(@answers) }
 
 pub fn Intake.new(budget: Budget) -> Intake { Intake { budget } }
 
@@ -34,6 +35,7 @@ pub fn Intake.add_original(edit self, name: Str, blob: Blob) -> List<Digest> {
 // helper, once for each of their new places.
 pub fn Intake.record(edit self, digest: Str, take answer: Answer) -> List<Digest> {
   require not @answers.has(digest)
+  claim @answers.has(digest)
 
   @answers[digest] = answer
   @locks.swap_remove(digest)
@@ -46,6 +48,8 @@ pub fn Intake.record_lock(edit self, digest: Str, notes: Set<Text>) {
 
 // Whether a file needs a helper. It doesn't if it's only in originals that are out of budget.
 pub fn Intake.wants(self, digest: Str) -> Bool {
+  claim if result { not @answers.has(digest) }
+
   spots = @waiting.get(digest) else return false
   not @answers.has(digest) and spots.any(spot => not @trees[spot.original].is_exhausted)
 }
@@ -109,9 +113,44 @@ fn Intake.failures(self, digest: Str) -> [Text] {
 }
 
 pub fn Intake.is_complete(self, original: Size) -> Bool {
+  claim result == every place in @trees[original].places {
+    place.stage is :opened(_) and has_no_failures(@answers, place.blob.digest)
+  }
+
   for at in 0..@trees[original].places.size {
     if @standing(original, at) is not :done { return false }
   }
 
   true
+}
+
+spec fn has_no_failures(answers: Map<Digest, Answer>, digest: Digest) -> Bool {
+  answers.get(digest) is some(:opened(found)) and found.failures.is_empty()
+}
+
+// Whether a file, and all that's inside it down to this many levels, was opened with no failures.
+// This goes by the helpers' answers alone, and not by the trees.
+spec fn is_fully_read(answers: Map<Digest, Answer>, digest: Digest, levels: Int) -> Bool {
+  some(:opened(found)) = answers.get(digest) else return false
+  if not found.failures.is_empty() { return false }
+  levels <= 0
+    or every child in found.children { is_fully_read(answers, child.blob.digest, levels - 1) }
+}
+
+// An original is complete only if all its descendants are. Place 0 is the original itself.
+pub proof fn complete_means_fully_read(state: Intake, original: Size, at: Size, levels: Int) {
+  require original < state.trees.size and at < state.trees[original].places.size
+  require state.is_complete(original)
+  claim is_fully_read(state.answers, state.trees[original].places[at].blob.digest, levels)
+
+  place = state.trees[original].places[at]
+  if levels > 0
+      and place.stage is :opened(first)
+      and state.answers.get(place.blob.digest) is some(:opened(found)) {
+    prove every i, child in found.children {
+      is_fully_read(state.answers, child.blob.digest, levels - 1)
+    } by {
+      complete_means_fully_read(state, original, first + i, levels - 1)
+    }
+  }
 }

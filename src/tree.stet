@@ -1,6 +1,6 @@
 // One original, and every place inside it where a file was found. The tree enforces the original's
 // budget. A file that turns up twice has two places, and is paid for twice.
-import ./contents { Blob, Contents }
+import ./contents { Answer, Blob, Child, Contents, Digest }
 
 // `depth` is how many levels below the original may be opened, and `size` is the total cost that
 // may come out of it.
@@ -36,6 +36,24 @@ pub type Tree {
   claim @places.sum(place => place.blob.size + 4096) <= @places[0].blob.size + 4096 + @spent
   // The work never stops for the size budget without a place that says so.
   claim @is_exhausted == any place in @places { place.stage is :too_large }
+
+// Whether these children have the places from `first` on, below the place `parent`.
+pub spec fn Tree.lists(self, parent: Int, first: Int, children: [Child]) -> Bool {
+  0 <= first and first + children.size <= @places.size and every i, child in children {
+    @places[first + i].parent == parent
+      and @places[first + i].name == child.name
+      and @places[first + i].blob == child.blob
+  }
+}
+
+// Whether each opened place has an answer, and lists every child in that answer.
+pub spec fn Tree.follows(self, answers: Map<Digest, Answer>) -> Bool {
+  every at, place in @places {
+    if place.stage is :opened(first) {
+      answers.get(place.blob.digest) is some(:opened(found)) and @lists(at, first, found.children)
+    }
+  }
+}
 
 pub fn Tree.new(name: Str, blob: Blob, budget: Budget) -> Tree {
   root = Place { parent: none, name, blob, depth: 0, path_size: name.size, stage: :unopened }
