@@ -51,9 +51,32 @@ fn write_list<E>(name: Str, size: Size, entry: fn(Size) -> Text, add: fn([u8]) f
 }
 
 fn original_entry(state: Intake, original: Size) -> OriginalEntry {
+  claim result.complete == state.is_complete(original)
+  claim result.complete == result.problems.is_empty()
+
+  // Going over either budget is always reported.
+  claim if state.trees[original].is_exhausted {
+    any listed in result.problems { listed.problem == "too_large" }
+  }
+
+  claim every place in state.trees[original].places {
+    if place.depth > state.budget.depth {
+      any listed in result.problems {
+        listed.problem == "too_deep" and listed.sha256 == place.blob.digest
+      }
+    }
+  }
+
   tree = state.trees[original]
   var problems = List<Problem>()
   for at, place in tree.places {
+    invariant problems.is_empty() == every i in 0..at { state.standing(original, i) is :done }
+    invariant every i in 0..at {
+      if tree.places[i].stage is :too_large {
+        any listed in problems { listed.problem == "too_large" }
+      }
+    }
+
     standing = state.standing(original, at)
     if standing is :done { continue }
     problems.push(Problem {
