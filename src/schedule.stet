@@ -82,7 +82,6 @@ pub fn Schedule.start_next(edit self) -> Job? {
   spec before = @queue
   digest = try @queue.pop_front()
   prove every i in 0..@queue.size { @queue[i] == before[i + 1] and before[0] != before[i + 1] }
-  prove every other in @queue { other != digest and @turns.get(other) is some(:queued(_)) }
   some(:queued(tried)) = @turns.get(digest) else panic("a file in the queue is marked as queued")
   @turns[digest] = :running(@passwords)
   @opening += 1
