@@ -1,13 +1,14 @@
 // Works out which of the inbox's files to take in, from one listing after another.
 import io
 import ./catalog { Unread }
-import ./inbox { Listing }
+import ./inbox { Inbox, Listing }
 
 pub type Arrivals {
   latest: Listing = Listing {},
   // How each file looked when it was last handed over.
   taken: Map<Text, io.Stat> = Map(),
-  unreadable: Map<Text, Unread> = Map(),
+  // Why each of the other files hasn't been taken in.
+  reasons: Map<Text, Text> = Map(),
 }
 
 pub fn Arrivals.new() -> Arrivals { Arrivals {} }
@@ -17,27 +18,29 @@ pub fn Arrivals.new() -> Arrivals { Arrivals {} }
 pub fn Arrivals.notice(edit self, take listing: Listing, must_settle: Bool) -> List<Text> {
   var names = List<Text>()
   for name, stat in listing.files {
-    is_settled = not must_settle or @latest.files.get(name) == stat
-    if is_settled and @taken.get(name) != stat {
+    if @taken.get(name) == stat { continue }
+    if not @reasons.has(name) { @reasons[name] = "its turn hasn't come yet" }
+    if not must_settle or @latest.files.get(name) == stat {
       @taken[name] = stat
       names.push(name)
     }
   }
 
   @taken.retain((name, _) => listing.files.has(name))
-  @unreadable.retain((name, _) => listing.files.has(name))
+  @reasons.retain((name, _) => listing.files.has(name))
   @latest = listing
   names
 }
 
-pub fn Arrivals.was_read(edit self, name: Str) { @unreadable.swap_remove(name) }
+pub fn Arrivals.was_read(edit self, name: Str) { @reasons.swap_remove(name) }
 
 // The next listing offers the file again, since mending its permissions doesn't change its Stat.
-pub fn Arrivals.was_unreadable(edit self, name: Str, take entry: Unread) {
-  @unreadable[name] = entry
+pub fn Arrivals.was_unreadable(edit self, name: Str, reason: Str) {
+  @reasons[name] = reason
   @taken.swap_remove(name)
 }
 
-pub fn Arrivals.unread(self) -> List<Unread> {
-  (@latest.unread + @unreadable.values()).sorted_by(entry => entry.name[..])
+pub fn Arrivals.unread(self, source: Inbox) -> List<Unread> {
+  files = @reasons.map((name, reason) => source.unread(name, reason))
+  (@latest.unread + files).sorted_by(entry => entry.name[..])
 }

@@ -300,3 +300,14 @@ test "a file that can't be read is reported, and a watch takes it once it can be
     expect read_catalog().unread == [] and complete() == ["fine", "shut"]
   })
 }
+
+test "a run that's stopped lists the originals that it hadn't reached" {
+  with_inbox([("a", slow(30, note("a"))), ("b", note("b"))], () => {
+    process = start_command("{command} --jobs 1 --queue 1")
+    wait(5s)
+    process.signal(:int)
+    expect process.wait_for_exit(10s) == 128 + 2
+    expect process.stdout().contains("/in/b: not read: its turn hasn't come yet\n")
+    expect read_catalog().unread.map(entry => short([entry.name])) == ["b"]
+  })
+}

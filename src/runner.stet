@@ -64,7 +64,7 @@ pub fn run(setup: Setup, take passwords: Passwords) -> Summary {
   }
 
   tasks.uncanceled(forever, () => runner.publish())
-  catalog.summarize(runner.state, runner.arrivals.unread())
+  catalog.summarize(runner.state, runner.arrivals.unread(setup.inbox))
 }
 
 fn Runner.resume(setup: Setup, take passwords: Passwords) -> Runner {
@@ -190,7 +190,7 @@ fn Runner.end_job(edit self, outcome: Outcome) -> Entry? {
     }
     :unreadable(name, reason) => {
       @schedule.finish_taking_in()
-      @arrivals.was_unreadable(name, @setup.inbox.unread(name, reason))
+      @arrivals.was_unreadable(name, reason)
       none
     }
     :tried(digest, :locked(notes)) => {
@@ -211,13 +211,13 @@ fn Runner.queue_all(edit self, digests: [Digest]) {
 }
 
 fn Runner.publish_if_due(edit self) {
-  is_outdated = @has_news or @arrivals.unread() != @published_unread
+  is_outdated = @has_news or @arrivals.unread(@setup.inbox) != @published_unread
   is_time = @schedule.is_idle() or Clock.monotonic() - @published_at >= publish_interval
   if is_outdated and is_time { @publish() }
 }
 
 fn Runner.publish(edit self) {
-  unread = @arrivals.unread()
+  unread = @arrivals.unread(@setup.inbox)
   io.save_with("{@setup.folder}/catalog.json", add => catalog.write(@state, unread, add))
   @has_news = false
   @published_unread = unread
