@@ -23,7 +23,7 @@ data Options {
   passwords: cli.File?,  // a file with a password on each line, which may grow during the run
   max_depth: Size = 10,  // how many levels to open below each original
   max_size: ByteCount = ByteCount { bytes: 1 << 30 },  // how much may come out of each original
-  jobs: Limit = 4,  // how many files to work on at once
+  jobs: Jobs = 4,  // how many files to work on at once
   queue: Limit = 64,  // take in no new original while this many files are waiting
   timeout: Timeout = 5m,  // how long a helper may take over one file
   retry_failed: Bool,  // give the files that failed in earlier runs another try
@@ -40,6 +40,7 @@ Options is cli.Cli {
 }
 
 type Programs = List<cli.Setting> where not it.is_empty(), "give at least one"
+type Jobs = Int where 1 <= it <= 1024  // Each is a process, with several open files.
 type Timeout = Duration where it > 0s
 
 data ByteCount { bytes: Size }
@@ -63,7 +64,7 @@ fn run(options: Options) -> Summary {
   }
 
   password_file = options.passwords?.path()
-  if password_file is some(file) and io.is_within(file, top) {
+  if password_file is some(file) and io.stat(file)?.kind == :file and io.is_within(file, top) {
     fail error.other("the passwords can't be in the inbox, or they'd end up in the catalog")
   }
 

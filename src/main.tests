@@ -134,6 +134,7 @@ test "a mistake on the command line ends the run with 2" {
       "in in/out --helper toy",
       "in . --helper toy",
       "{command} --jobs 0",
+      "{command} --jobs 9223372036854775807",
       "{command} --passwords nowhere",
       "{command} --passwords in/a",
       "{command} --max-size lots",

@@ -41,5 +41,10 @@ expect_text catalog/catalog.json 'it took too long'
 expect_text catalog/catalog.json 'it exited with 3: no good'
 [ "$(du -sk catalog | cut -f1)" -lt 500 ]
 
+# Passwords can come through a pipe, as from a password manager.
+mkdir safe
+echo 'read -r word; [ "$word" = sesame ] || echo locked' > safe/box
+echo sesame | expect_exit 0 "$PROGRAM" safe opened --helper ./helper --passwords /dev/stdin
+
 expect_exit 2 "$PROGRAM" inbox catalog --helper ./missing
 expect_text err "can't run the helper"
